@@ -1,0 +1,29 @@
+# Notes
+
+## Open questions
+- **What do the card network files look like?** The brief gives no format, so they're CSV files of our
+  own, which README.md describes. Real network files have to be converted, or the Python module taught
+  to read them.
+- **Which programs and fee classes are there?** The brief names none. There are two programs, `general`
+  and `consumer-only`, and the fallback class of the second is called `non-qualified`.
+- **Should a tie stop the files from loading?** It doesn't, so that one bad row can't stop every
+  payment. A card is refused if its longest ranges disagree. A tie among shorter ranges, which a longer
+  one beats, is ignored.
+- **May a range be longer than 11 digits?** It's refused, since the shortest card number has 12, and a
+  longer prefix could be a whole number. Files that pad their ranges to 19 digits need them cut first.
+
+## Rules that must always hold
+1. A customer's card number never appears in the output or the logs, and nor does any digit of it
+   beyond the ranges' longest prefix.
+2. A card is only described by a range that contains it, and whose start isn't after its end. If the
+   Python module returns any other range, its whole answer is rejected.
+3. When several ranges match a card, the one with the longest prefix wins.
+4. When different products tie for the longest prefix, the card is refused, and nobody guesses.
+5. A commercial card on a consumer-only program gets that program's fallback fee class, and never the
+   commercial one.
+6. Each line of input gets one line of output, in order, so that no answer is taken for another card's.
+
+## Other rules
+- A card's check digit isn't tested, since some real cards don't have one.
+- Ranges tie if they differ in product name, country or being commercial. Rows that agree on all three
+  may overlap or repeat.
