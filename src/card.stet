@@ -1,0 +1,29 @@
+// Holds a card number so that the rest of the program can only see how it begins.
+
+// Only this module can look inside the seal, and it can't be printed or passed to any port.
+sealed Hidden
+
+type Digits = Text where 12 <= it.size <= 19 and is_digits(it)
+
+// A prefix is shorter than the shortest card number, so it's never a whole one.
+pub type PrefixLength = Int where 1 <= it <= 11
+pub type Prefix = Text where 1 <= it.size <= 11 and is_digits(it)
+
+pub type CardNumber { digits: Hidden<Digits> }
+
+fn is_digits(text: Str) -> Bool { text.bytes.all(byte => byte is '0'..='9') }
+
+// Reads a number of 12 to 19 digits, ignoring the spaces and hyphens that people group them with.
+pub fn CardNumber.parse(line: [u8]) -> CardNumber? {
+  text = try line.trim().filter(byte => byte is not ' ' | '-').into_text()
+  CardNumber { digits: Hidden(try Digits.of(text)) }
+}
+
+fn CardNumber.revealed(self) -> Str { reveal @digits }
+
+// This is the only way for another module to learn anything about a number.
+pub fn CardNumber.prefix(self, length: PrefixLength) -> Prefix {
+  claim @revealed().starts_with(result) and result.size == length and length < @revealed().size
+
+  @revealed()[..length]
+}
