@@ -1,0 +1,113 @@
+#!/usr/bin/env python3
+"""Tests the Python module by itself."""
+import random
+import sys
+import tempfile
+import unittest
+from pathlib import Path
+
+sys.path.insert(0, str(Path(__file__).resolve().parent.parent / "legacy"))
+
+import card_ranges
+from card_ranges import CardRange, FileError, FolderError, RangeTable
+
+HEADER = b"start,end,product,country,commercial\n"
+
+
+def load(files):
+    with tempfile.TemporaryDirectory() as folder:
+        for name, contents in files.items():
+            Path(folder, name).write_bytes(contents)
+        return card_ranges.load(folder)
+
+
+class LoadingTest(unittest.TestCase):
+    def assert_refused(self, contents, line, problem):
+        with self.assertRaises(FileError, msg=contents) as caught:
+            load({"a.csv": contents})
+        self.assertEqual(caught.exception.args, ("a.csv", line, problem))
+
+    def test_reads_every_range_file(self):
+        table = load({
+            "a.csv": HEADER + b"4,4,Visa,US,no\n",
+            "B.CSV": HEADER + b"410,419,Fleet,GB,yes\n",
+            "._a.csv": b"\xff",
+            "notes.txt": b"not ranges",
+        })
+        self.assertEqual(table.longest_prefix, 3)
+        self.assertCountEqual(table.matching("415"), [
+            CardRange("4", "4", "Visa", "US", False),
+            CardRange("410", "419", "Fleet", "GB", True),
+        ])
+
+    def test_reads_what_a_spreadsheet_saves(self):
+        contents = b"\xef\xbb\xbf" + HEADER + '04, 05 ,"Crédit, Or",FR,no\r\n,,,,\r\n\r\n'.encode()
+        self.assertEqual(
+            load({"a.csv": contents}).matching("04"),
+            [CardRange("04", "05", "Crédit, Or", "FR", False)],
+        )
+
+    def test_refuses_a_bad_row(self):
+        for row, problem in [
+            (b"4,4,Visa,US", "bad_row"),
+            (b"4,4,Visa,US,no,extra", "bad_row"),
+            (b'4,4,"Visa,US,no', "bad_row"),
+            (b",4,Visa,US,no", "bad_prefix"),
+            (b"4,49,Visa,US,no", "bad_prefix"),
+            (b"4x,4x,Visa,US,no", "bad_prefix"),
+            ("４,４,Visa,US,no".encode(), "bad_prefix"),
+            (b"400000000000,400000000000,Visa,US,no", "bad_prefix"),
+            (b"42,41,Visa,US,no", "start_after_end"),
+            (b"4,4, ,US,no", "bad_product"),
+            (b"4,4,Vi\tsa,US,no", "bad_product"),
+            (b"4,4,Visa,USA,no", "bad_country"),
+            (b"4,4,Visa,us,no", "bad_country"),
+            (b"4,4,Visa,US,", "bad_commercial"),
+            (b"4,4,Visa,US,Y", "bad_commercial"),
+        ]:
+            self.assert_refused(HEADER + b"5,5,Mastercard,US,no\n" + row + b"\n", 3, problem)
+
+    def test_refuses_a_bad_file(self):
+        self.assert_refused(b"", 1, "bad_header")
+        self.assert_refused(b"4,4,Visa,US,no\n", 1, "bad_header")
+        self.assert_refused(HEADER + b"4,4,Cr\xe9dit,FR,no\n", None, "not_utf8")
+
+    def test_refuses_a_file_that_cannot_be_read(self):
+        with tempfile.TemporaryDirectory() as folder, self.assertRaises(FileError) as caught:
+            Path(folder, "a.csv").mkdir()
+            card_ranges.load(folder)
+        self.assertEqual(caught.exception.args, ("a.csv", None, "unreadable"))
+
+    def test_refuses_a_folder_without_ranges(self):
+        for files in [{}, {"a.csv": HEADER}]:
+            with self.assertRaisesRegex(FolderError, "no_ranges"):
+                load(files)
+        with self.assertRaisesRegex(FolderError, "unreadable"):
+            card_ranges.load("no such folder")
+
+
+class MatchingTest(unittest.TestCase):
+    def test_leaves_out_ranges_longer_than_the_prefix(self):
+        self.assertEqual(RangeTable([CardRange("300", "599", "Wide", "US", False)]).matching("4"), [])
+
+    def test_agrees_with_a_search_by_number(self):
+        rng = random.Random(1)
+        for _ in range(30):
+            ranges = []
+            for index in range(40):
+                size = rng.randint(1, 3)
+                low = rng.randrange(10**size)
+                high = min(low + rng.choice([0, 1, 9, 150]), 10**size - 1)
+                ranges.append(CardRange(f"{low:0{size}}", f"{high:0{size}}", f"P{index}", "US", False))
+
+            table = RangeTable(ranges)
+            for number in range(1000):
+                expected = [
+                    each for each in ranges
+                    if int(each.start) <= number // 10 ** (3 - len(each.start)) <= int(each.end)
+                ]
+                self.assertCountEqual(table.matching(f"{number:03}"), expected)
+
+
+if __name__ == "__main__":
+    unittest.main()
