@@ -1,0 +1,1 @@
+# files: legacy/card_ranges.py
