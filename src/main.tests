@@ -1,0 +1,75 @@
+// These tests run the real main, with the real Python module, on a simulated machine.
+import server/scenarios { CommandResult, becomes_true, run_command, start_command }
+
+const general = "--ranges testdata/ranges --program general"
+const consumer_only = "--ranges testdata/ranges --program consumer-only"
+
+const classic = "product=Visa Classic\tcountry=US\tcommercial=no\tfee_class=consumer\n"
+const purchasing = "product=Visa Purchasing\tcountry=US\tcommercial=yes\tfee_class="
+
+fn with_tool(scene: fn()) { scenarios.run(main, autostart: false, scene) }
+
+test "a consumer card has the same fee class on every program" with scenarios {
+  with_tool(() => {
+    expect run_command(each(general, consumer_only), input: "4111 1111 1111 1111\r\n")
+      == CommandResult { stdout: classic }
+  })
+}
+
+test "a commercial card downgrades on a consumer-only program" with scenarios {
+  with_tool(() => {
+    expect run_command(general, input: "4484000000000000")
+      == CommandResult { stdout: "{purchasing}commercial\n" }
+    expect run_command(consumer_only, input: "4484000000000000")
+      == CommandResult { stdout: "{purchasing}non-qualified\n" }
+  })
+}
+
+test "every line gets its own answer, even after one is refused" with scenarios {
+  input = "4111111111111111\n\n41111111111111x1\n9111111111111111\n4485001000000000\n"
+  with_tool(() => {
+    expect run_command(general, input: input) == CommandResult {
+      exit_code: 1,
+      stdout: classic
+        + "error=bad_number\nerror=bad_number\nerror=no_range\n"
+        + "product=Visa Gift\tcountry=CA\tcommercial=no\tfee_class=consumer\n",
+      stderr: "cardrange: line 2: a card number has 12 to 19 digits\n"
+        + "cardrange: line 3: a card number has 12 to 19 digits\n"
+        + "cardrange: line 4: no range contains this card\n",
+    }
+  })
+}
+
+test "no input gives no output" with scenarios {
+  with_tool(() => { expect run_command(general) == CommandResult {} })
+}
+
+test "a tie only refuses the cards that are in both ranges" with scenarios {
+  input = "4400000000000000\n4399999999999999\n"
+  with_tool(() => {
+    expect run_command("--ranges testdata/tied --program general", input: input) == CommandResult {
+      exit_code: 1,
+      stdout: "error=tie\n" + classic,
+      stderr: "cardrange: line 1: different products tie for this card's longest prefix\n",
+    }
+  })
+}
+
+test "nothing is looked up in a bad file" with scenarios {
+  with_tool(() => {
+    expect run_command("--ranges testdata/backwards --program general", input: "4111111111111111\n")
+      == CommandResult {
+        exit_code: 2,
+        stderr: "cardrange: \"visa.csv\": line 2: the start is after the end\n",
+      }
+  })
+}
+
+test "a clerk gets each answer before typing the next number" with scenarios {
+  with_tool(() => {
+    process = start_command(general, has_terminal: true)
+    process.type_text("4111111111111111\n")
+    expect becomes_true(1s, () => process.terminal_output().contains("product=Visa Classic"))
+    process.signal(:kill)
+  })
+}
