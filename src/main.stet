@@ -5,6 +5,7 @@
 import cli
 import grants
 import io
+import system
 import ./card { CardNumber }
 import ./fees { Program }
 import ./lookup { Catalog, Quote, Refusal }
@@ -55,10 +56,25 @@ fn bad_file_message(file: BadFile) -> LogLine {
   "{file.name}: line {line}: {file.problem.message}"
 }
 
+// The message for an unknown option quotes it, and it may be a card number in the wrong place.
+fn report_bad_usage(e: cli.Error) -> u8 {
+  if e.reason is :no_operands {
+    return io.report(exit_trouble, "cardrange: give card numbers on standard input (see --help)")
+  }
+
+  var message = ""
+  for char in e.text().unquoted().chars {
+    message.push_char(if char.is_digit() { '#' } else { char })
+  }
+
+  io.report(exit_trouble, "cardrange: {system.unquoted_line(message)} (see --help)")
+}
+
 fn main() -> u8 {
-  options = cli.read<Options>("cardrange") catch e { return cli.report(e) }
+  options = cli.read<Options>("cardrange") catch e { return report_bad_usage(e) }
   catalog = Catalog.load(grants.readable(options.ranges.path())) catch e {
     return match e {
+      // The folder's name is left out for the same reason as an unknown option's digits.
       BadFolder(folder) => io.report(exit_trouble, "cardrange: --ranges: {folder.problem.message}")
       BadFile(file) => io.report(exit_trouble, "cardrange: {bad_file_message(file)}")
     }

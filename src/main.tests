@@ -73,3 +73,46 @@ test "a clerk gets each answer before typing the next number" with scenarios {
     process.signal(:kill)
   })
 }
+
+type Digit = Int where 0 <= it <= 9
+type Tail = List<Digit> where 4 <= it.size <= 11
+
+// Each has the 8 digits of the longest range in testdata/ranges.
+table Start  | digits: Str {
+  consumer   | "41111111"
+  commercial | "55600000"
+  nested     | "44850015"
+  unknown    | "91111111"
+  mistyped   | "4111111x"
+}
+
+test "digits beyond the longest prefix make no difference to what's printed or logged" (
+  start: Start,
+  tail: Tail,
+  is_general: Bool,
+) with scenarios {
+  arguments = if is_general { general } else { consumer_only }
+  number = start.digits + tail.map(digit => "{digit}").join("")
+  with_tool(() => {
+    expect run_command(arguments, input: number)
+      == run_command(arguments, input: start.digits + "0000")
+  })
+}
+
+test "a card number among the arguments isn't repeated" with scenarios {
+  number = "4123456789012345"
+  (arguments, message) = each(
+    ("{general} {number}", "give card numbers on standard input"),
+    ("{general} --{number}", "unknown option --################"),
+    ("{general} --card={number}", "unknown option --card"),
+    (
+      "--ranges testdata/ranges --program {number}",
+      "--program has to be one of general, consumer-only",
+    ),
+  )
+
+  with_tool(() => {
+    expect run_command(arguments)
+      == CommandResult { exit_code: 2, stderr: "cardrange: {message} (see --help)\n" }
+  })
+}
