@@ -1,10 +1,11 @@
-// cardrange --ranges FOLDER --program PROGRAM
+// CARD_RANGES=FOLDER cardrange --program NAME
 //
 // Reads card numbers from standard input, one on each line, and prints a line about each card. They
 // aren't taken as arguments, which other users can see and shells keep in their history.
 import cli
 import grants
 import io
+import settings
 import system
 import ./card { CardNumber }
 import ./fees { Program }
@@ -15,13 +16,12 @@ const exit_refused: u8 = 1
 const exit_trouble: u8 = 2
 
 // Reads card numbers from standard input, one on each line, and prints each card's product, issuing
-// country, whether it's commercial, and its fee class.
+// country, whether it's commercial, and its fee class. CARD_RANGES names the folder of range files.
 data Options {
-  ranges: cli.File,  // the folder of the card networks' range files
   program: Program,  // the merchant's program type
 }
 
-Options is cli.Cli { ranges as "--ranges FOLDER", program as "--program" }
+Options is cli.Cli { program as "--program" }
 
 fn quote_line(quote: Quote) -> Text {
   product = quote.product
@@ -72,11 +72,17 @@ fn report_bad_usage(e: cli.Error) -> u8 {
 
 fn main() -> u8 {
   options = cli.read<Options>("cardrange") catch e { return report_bad_usage(e) }
-  catalog = Catalog.load(grants.readable(options.ranges.path())) catch e {
+
+  // This isn't an option, because the runtime may log the name of a missing folder before main
+  // starts, and an argument may be a card number.
+  setting = settings.path("CARD_RANGES") catch e { return settings.report(e) }
+  folder = setting
+    else return io.report(exit_trouble, "cardrange: set CARD_RANGES to the folder of range files")
+
+  catalog = Catalog.load(grants.readable(folder)) catch e {
     return match e {
-      // The folder's name is left out for the same reason as an unknown option's digits.
-      BadFolder(folder) => io.report(exit_trouble, "cardrange: --ranges: {folder.problem.message}")
-      BadFile(file) => io.report(exit_trouble, "cardrange: {bad_file_message(file)}")
+      BadFolder(bad) => io.report(exit_trouble, "cardrange: CARD_RANGES: {bad.problem.message}")
+      BadFile(bad) => io.report(exit_trouble, "cardrange: {bad_file_message(bad)}")
     }
   }
 

@@ -1,13 +1,17 @@
 // These tests run the real main, with the real Python module, on a simulated machine.
 import server/scenarios { CommandResult, becomes_true, run_command, start_command }
 
-const general = "--ranges testdata/ranges --program general"
-const consumer_only = "--ranges testdata/ranges --program consumer-only"
+const general = "--program general"
+const consumer_only = "--program consumer-only"
 
 const classic = "product=Visa Classic\tcountry=US\tcommercial=no\tfee_class=consumer\n"
 const purchasing = "product=Visa Purchasing\tcountry=US\tcommercial=yes\tfee_class="
 
-fn with_tool(scene: fn()) { scenarios.run(main, autostart: false, scene) }
+fn with_ranges(folder: Str, scene: fn()) {
+  scenarios.run(main, autostart: false, settings: ["CARD_RANGES={folder}"], scene)
+}
+
+fn with_tool(scene: fn()) { with_ranges("testdata/ranges", scene) }
 
 test "a consumer card has the same fee class on every program" with scenarios {
   with_tool(() => {
@@ -46,8 +50,8 @@ test "no input gives no output" with scenarios {
 
 test "a tie only refuses the cards that are in both ranges" with scenarios {
   input = "4400000000000000\n4399999999999999\n"
-  with_tool(() => {
-    expect run_command("--ranges testdata/tied --program general", input: input) == CommandResult {
+  with_ranges("testdata/tied", () => {
+    expect run_command(general, input: input) == CommandResult {
       exit_code: 1,
       stdout: "error=tie\n" + classic,
       stderr: "cardrange: line 1: different products tie for this card's longest prefix\n",
@@ -56,12 +60,20 @@ test "a tie only refuses the cards that are in both ranges" with scenarios {
 }
 
 test "nothing is looked up in a bad file" with scenarios {
-  with_tool(() => {
-    expect run_command("--ranges testdata/backwards --program general", input: "4111111111111111\n")
-      == CommandResult {
-        exit_code: 2,
-        stderr: "cardrange: \"visa.csv\": line 2: the start is after the end\n",
-      }
+  with_ranges("testdata/backwards", () => {
+    expect run_command(general, input: "4111111111111111\n") == CommandResult {
+      exit_code: 2,
+      stderr: "cardrange: \"visa.csv\": line 2: the start is after the end\n",
+    }
+  })
+}
+
+test "the folder of ranges has to be named" with scenarios {
+  scenarios.run(main, autostart: false, () => {
+    expect run_command(general) == CommandResult {
+      exit_code: 2,
+      stderr: "cardrange: set CARD_RANGES to the folder of range files\n",
+    }
   })
 }
 
@@ -105,10 +117,7 @@ test "a card number among the arguments isn't repeated" with scenarios {
     ("{general} {number}", "give card numbers on standard input"),
     ("{general} --{number}", "unknown option --################"),
     ("{general} --card={number}", "unknown option --card"),
-    (
-      "--ranges testdata/ranges --program {number}",
-      "--program has to be one of general, consumer-only",
-    ),
+    ("--program {number}", "--program has to be one of general, consumer-only"),
   )
 
   with_tool(() => {
