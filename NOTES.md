@@ -11,6 +11,8 @@
   one beats, is ignored.
 - **May a range be longer than 11 digits?** It's refused, since the shortest card number has 12, and a
   longer prefix could be a whole number. Files that pad their ranges to 19 digits need them cut first.
+- **May a message show the digits in a file's name?** It doesn't, since a stray file may be named after
+  a card. Each digit is shown as `#`, so `visa-1.csv` and `visa-2.csv` look alike in a message.
 
 ## Rules that must always hold
 1. A customer's card number never appears in the output or the logs, and nor does any digit of it

@@ -11,6 +11,7 @@ import ./card { CardNumber }
 import ./fees { Program }
 import ./lookup { Catalog, Quote, Refusal }
 import ./ranges { BadFile, BadFolder }
+import ./redact
 
 const exit_refused: u8 = 1
 const exit_trouble: u8 = 2
@@ -51,9 +52,11 @@ fn answer_each_line(catalog: Catalog, program: Program) -> Bool {
   all_found
 }
 
+// A file that was left among the ranges by mistake may be named after a card.
 fn bad_file_message(file: BadFile) -> LogLine {
-  line = file.line else return "{file.name}: {file.problem.message}"
-  "{file.name}: line {line}: {file.problem.message}"
+  name = redact.without_digits(file.name)
+  line = file.line else return "{name}: {file.problem.message}"
+  "{name}: line {line}: {file.problem.message}"
 }
 
 // The message for an unknown option quotes it, and it may be a card number in the wrong place.
@@ -62,11 +65,7 @@ fn report_bad_usage(e: cli.Error) -> u8 {
     return io.report(exit_trouble, "cardrange: give card numbers on standard input (see --help)")
   }
 
-  var message = ""
-  for char in e.text().unquoted().chars {
-    message.push_char(if char.is_digit() { '#' } else { char })
-  }
-
+  message = redact.without_digits(e.text().unquoted())
   io.report(exit_trouble, "cardrange: {system.unquoted_line(message)} (see --help)")
 }
 

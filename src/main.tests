@@ -68,6 +68,16 @@ test "nothing is looked up in a bad file" with scenarios {
   })
 }
 
+test "a card number in a bad file's name isn't repeated" with scenarios {
+  with_ranges("testdata/misnamed", () => {
+    expect run_command(general, input: "4123456789012345\n") == CommandResult {
+      exit_code: 2,
+      stderr: "cardrange: \"################.csv\": line 1: "
+        + "expected the header start,end,product,country,commercial\n",
+    }
+  })
+}
+
 test "the folder of ranges has to be named" with scenarios {
   scenarios.run(main, autostart: false, () => {
     expect run_command(general) == CommandResult {
@@ -116,6 +126,7 @@ test "a card number among the arguments isn't repeated" with scenarios {
   (arguments, message) = each(
     ("{general} {number}", "give card numbers on standard input"),
     ("{general} --{number}", "unknown option --################"),
+    ("{general} --４１２３", "unknown option \"--####\""),
     ("{general} --card={number}", "unknown option --card"),
     ("--program {number}", "--program has to be one of general, consumer-only"),
   )

@@ -39,3 +39,21 @@ expect_exit 2 ranges
 diff /dev/null out
 echo 'cardrange: "cards.csv": line 2: the start and the end need the same number of digits, from 1 to 11' |
   diff - err
+
+# Nor is one in a file's name, or in the name of the folder.
+rm ranges/cards.csv
+printf '\377' > 'ranges/4123 4567 8901 2345.csv'
+expect_exit 2 ranges
+diff /dev/null out
+echo "cardrange: \"#### #### #### ####.csv\": it isn't UTF-8" | diff - err
+
+# The sandbox denies a link that leaves the folder.
+ln -s ../cards ranges/0123456789012345.csv
+expect_exit 2 ranges
+diff /dev/null out
+echo "cardrange: \"################.csv\": it can't be read" | diff - err
+
+mkdir 4123456789012345
+expect_exit 2 4123456789012345
+diff /dev/null out
+echo 'cardrange: CARD_RANGES: it has no .csv file with a range in it' | diff - err
