@@ -1,4 +1,6 @@
 // Asks the Python module, legacy/card_ranges.py, about card ranges. ranges.py answers the port.
+part proofs/digits
+
 import grants
 import ./card { Prefix, PrefixLength }
 
@@ -11,8 +13,27 @@ pub data Range { start: Prefix, end: Prefix, product: Product }
 
 pub fn Range.length(self) -> Int { @start.size }
 
+pub spec fn number_of(digits: [u8]) -> Int { value_of_digits(digits, 10) }
+
+// What the specification asks of a range, in numbers. It shares no code with `contains`.
+pub spec fn covers(range: Range, prefix: [u8]) -> Bool {
+  size = range.start.size
+  range.end.size == size
+    and size <= prefix.size
+    and number_of(range.start) <= number_of(prefix[..size]) <= number_of(range.end)
+}
+
 // Digit strings of the same length compare as their numbers do.
-pub fn Range.contains(self, prefix: Str) -> Bool {
+pub fn Range.contains(self, prefix: Prefix) -> Bool {
+  claim result == covers(self, prefix) by {
+    if @end.size == @start.size and @start.size <= prefix.size {
+      digits_sort_as_numbers(prefix.bytes[..@start.size], @start)
+      digits_sort_as_numbers(@end, prefix.bytes[..@start.size])
+    }
+  }
+
+  claim never panics
+
   @end.size == @length()
     and @length() <= prefix.size
     and @start.bytes <= prefix.bytes[..@length()] <= @end.bytes

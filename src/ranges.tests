@@ -7,6 +7,27 @@ test "a range contains the prefixes from its start to its end" {
   expect visa_range("09", "41").contains(number.zero_pad(3)) == (90 <= number <= 419)
 }
 
+test "a range of any length includes both of its ends, and neither neighbor" {
+  size = each(1..=11)
+
+  // From two digits up, each end has a carry beside it, as 100 and 799 have.
+  (low, high) = (Int(10).pow(size - 1), 8 * Int(10).pow(size - 1) - 1)
+  range = visa_range(low.zero_pad(size), high.zero_pad(size))
+
+  (number, is_inside) = each((low - 1, false), (low, true), (high, true), (high + 1, false))
+  rest = each("", "0", "9").repeat(11 - size)
+  expect range.contains(number.zero_pad(size) + rest) == is_inside
+}
+
+test "a range of one prefix contains no prefix that differs from it in any digit" {
+  prefix = "41234567814"
+  range = visa_range(prefix, prefix)
+  expect range.contains(prefix)
+
+  at = each(0..11)
+  expect not range.contains(prefix[..at] + each("0", "9") + prefix[at + 1..])
+}
+
 test "a range that's backwards, uneven or longer than the prefix doesn't contain it" {
   range = each(visa_range("49", "40"), visa_range("4", "49"), visa_range("4000", "4999"))
   expect not range.contains("450")
