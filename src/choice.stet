@@ -26,6 +26,7 @@ pub fn winning_product(matches: [Range]) -> Product {
   claim if succeeds { is_winner(result, matches) }
   claim (fails NoWinner.no_range) == matches.is_empty()
   claim (fails NoWinner.tie) == has_tie(matches)
+  claim never panics
 
   longest = matches.max_by(range => range.length()) else fail NoWinner.no_range
   if matches.any(range => range.length() == longest.length() and range.product != longest.product) {

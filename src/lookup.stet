@@ -4,7 +4,7 @@ import tasks
 import ./card { CardNumber, PrefixLength }
 import ./choice
 import ./fees { FeeClass, Program }
-import ./ranges { Product, RangeTable }
+import ./ranges { Product, Range, RangeTable }
 
 pub type Catalog { ranges: RangeTable, longest_prefix: PrefixLength }
 pub data Quote { product: Product, fee_class: FeeClass }
@@ -25,18 +25,58 @@ pub fn Catalog.load(folder: grants.Readable) -> Catalog {
   Catalog { longest_prefix: table.longest_prefix(), ranges: table }
 }
 
-fn Catalog.quote_or_panic(self, number: CardNumber, program: Program) -> Quote {
-  claim before RangeTable.matching(_, prefix) { prefix == number.prefix(@longest_prefix) }
+// An answer that breaks the port's guarded claim is a panic, and so is an exception in Python.
+// Isolating the call confines either to this one card. Nothing else is isolated, so that a bug in
+// this program isn't blamed on the module.
+fn Catalog.matches(self, number: CardNumber) -> List<Range> {
+  claim RangeTable.matching.calls.size <= 1
+  claim before RangeTable.matching(_, prefix) { prefix == number.all_digits()[..@longest_prefix] }
+  claim if succeeds { RangeTable.matching returned result }
   claim if succeeds {
-    last RangeTable.matching(_, prefix) returned matches
-      and matches.all(range => range.start <= range.end and range.contains(prefix))
-      and choice.is_winner(result.product, matches)
+    every range in result {
+      ranges.covers(range, number.all_digits())
+        and range.start <= range.end
+        and range.length() <= @longest_prefix
+    }
   }
 
-  claim if succeeds { result.fee_class == fees.fee_class(result.product, program) }
+  prefix = number.prefix(@longest_prefix)
+  tasks.isolated(() => @ranges.matching(prefix)) catch tasks.StopReport(_) {
+    fail Refusal.bad_answer
+  }
+}
 
-  matches = @ranges.matching(number.prefix(@longest_prefix))
-  product = choice.winning_product(matches) catch e {
+// These two say what the module's latest answer calls for.
+pub spec fn is_right_quote(quote: Quote, program: Program) -> Bool {
+  last Catalog.matches returned matches
+    and choice.is_winner(quote.product, matches)
+    and quote.fee_class == fees.fee_class(quote.product, program)
+}
+
+pub spec fn is_right_refusal(refusal: Refusal) -> Bool {
+  match refusal {
+    :bad_number => false
+    :bad_answer => Catalog.matches failed _
+    :no_range => last Catalog.matches returned matches and matches.is_empty()
+    :tie => last Catalog.matches returned matches and choice.has_tie(matches)
+  }
+}
+
+pub fn Catalog.quote(self, number: CardNumber, program: Program) -> Quote {
+  claim Catalog.matches.calls.size == 1
+  claim never uses ranges.Ranges except [Catalog.matches]
+  claim before Catalog.matches(_, asked) { asked.all_digits() == number.all_digits() }
+  claim if succeeds { is_right_quote(result, program) }
+  claim if fails refusal { is_right_refusal(refusal) }
+
+  // The harm to rule out is that a good card is turned away.
+  claim if last Catalog.matches returned matches
+      and not matches.is_empty()
+      and not choice.has_tie(matches) {
+    succeeds
+  }
+
+  product = choice.winning_product(@matches(number)) catch choice.NoWinner(e) {
     fail match e {
       :no_range => Refusal.no_range
       :tie => Refusal.tie
@@ -44,12 +84,4 @@ fn Catalog.quote_or_panic(self, number: CardNumber, program: Program) -> Quote {
   }
 
   Quote { product, fee_class: fees.fee_class(product, program) }
-}
-
-// An answer that breaks the port's guarded claim is a panic, and so is an exception in Python.
-// Isolating the call confines either to this one card.
-pub fn Catalog.quote(self, number: CardNumber, program: Program) -> Quote {
-  tasks.isolated(() => @quote_or_panic(number, program)) catch tasks.StopReport(_) {
-    fail Refusal.bad_answer
-  }
 }
