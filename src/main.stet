@@ -7,9 +7,9 @@ import grants
 import io
 import settings
 import system
-import ./card { CardNumber }
+import ./answers { print_answer }
 import ./fees { Program }
-import ./lookup { Catalog, Quote, Refusal }
+import ./lookup { Catalog }
 import ./ranges { BadFile, BadFolder }
 import ./redact
 
@@ -24,29 +24,12 @@ data Options {
 
 Options is cli.Cli { program as "--program" }
 
-fn quote_line(quote: Quote) -> Text {
-  product = quote.product
-  commercial = if product.is_commercial { "yes" } else { "no" }
-  "product={product.name}\tcountry={product.country}\tcommercial={commercial}\tfee_class={quote.fee_class.label}"
-}
-
-fn answer(line: [u8], catalog: Catalog, program: Program) -> Text {
-  number = CardNumber.parse(line) else fail Refusal.bad_number
-  quote_line(catalog.quote(number, program))
-}
-
 // Returns whether every card was found.
 fn answer_each_line(catalog: Catalog, program: Program) -> Bool {
   var line_number = 0, all_found = true
   io.each_stdin_line(line => {
     line_number += 1
-    output = answer(line, catalog, program) catch refusal {
-      Log.line("cardrange: line {line_number}: {refusal.message}")
-      all_found = false
-      "error={refusal.name}"
-    }
-
-    Console.print(output)
+    if not print_answer(line, line_number, catalog, program) { all_found = false }
   })
 
   all_found
