@@ -5,5 +5,7 @@ limits src/main.stet
   may run nothing
   may read $CARD_RANGES
   only src/lookup may use src/card.CardNumber.prefix
+  only src/main may use Stdin
+  only src/main, src/answers may use Log
 
 foreign src/ranges sandboxed

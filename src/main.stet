@@ -8,10 +8,27 @@ import io
 import settings
 import system
 import ./answers { print_answer }
+import ./card { CardNumber }
 import ./fees { Program }
 import ./lookup { Catalog }
-import ./ranges { BadFile, BadFolder }
+import ./ranges { BadFile, BadFolder, RangeTable }
 import ./redact
+
+// Only print_answer can say anything about a card. cli.read prints the help.
+claim never uses Stdout except [print_answer, cli.read]
+claim never uses print_answer except [answer_each_line]
+
+// Every card is answered for the program that the command line names.
+claim before print_answer(_, _, _, program) {
+  any cli.read<Options> returned options { options.program == program }
+}
+
+// Nothing gets more of a number, or gives Python more, than the longest range has.
+claim before CardNumber.prefix(_, length) { RangeTable.longest_prefix returned length }
+
+claim before RangeTable.matching(_, prefix) {
+  any RangeTable.longest_prefix returned length { prefix.size == length }
+}
 
 const exit_refused: u8 = 1
 const exit_trouble: u8 = 2
@@ -26,8 +43,13 @@ Options is cli.Cli { program as "--program" }
 
 // Returns whether every card was found.
 fn answer_each_line(catalog: Catalog, program: Program) -> Bool {
+  claim never uses Log except [print_answer]
+
   var line_number = 0, all_found = true
   io.each_stdin_line(line => {
+    claim print_answer.calls.size == 1
+    claim before print_answer(answered) { answered == line }
+
     line_number += 1
     if not print_answer(line, line_number, catalog, program) { all_found = false }
   })
@@ -53,6 +75,13 @@ fn report_bad_usage(e: cli.Error) -> u8 {
 }
 
 fn main() -> u8 {
+  // A script can rely on the exit code.
+  claim if result == 0 {
+    answer_each_line returned _ and print_answer never returned false
+  }
+
+  claim if result == 1 { print_answer returned false }
+
   options = cli.read<Options>("cardrange") catch e { return report_bad_usage(e) }
 
   // This isn't an option, because the runtime may log the name of a missing folder before main
