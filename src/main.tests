@@ -1,5 +1,8 @@
 // These tests run the real main, with the real Python module, on a simulated machine.
+import sim
 import server/scenarios { CommandResult, becomes_true, run_command, start_command }
+import ./card { Prefix, PrefixLength }
+import ./ranges { Product, Range, Ranges }
 
 const general = "--program general"
 const consumer_only = "--program consumer-only"
@@ -55,6 +58,36 @@ test "a tie only refuses the cards that are in both ranges" with scenarios {
       exit_code: 1,
       stdout: "error=tie\n" + classic,
       stderr: "cardrange: line 1: different products tie for this card's longest prefix\n",
+    }
+  })
+}
+
+// Adds a range of 4s to each of the real module's answers, which is wrong for any other card.
+type StrayRange {}
+
+StrayRange is Ranges {
+  fn load(self, folder: grants.Readable) -> RangeTable { RangeTable.load(folder) }
+  fn longest_prefix(self, table: RangeTable) -> PrefixLength { table.longest_prefix() }
+
+  fn matching(self, table: RangeTable, prefix: Prefix) -> List<Range> {
+    product = Product { name: "Visa Classic", country: "US", is_commercial: false }
+    table.matching(prefix) + [Range { start: "4", end: "4", product }]
+  }
+}
+
+fn main_with_stray_range() -> u8 {
+  with Ranges = StrayRange {} { main() }
+}
+
+test "a wrong answer from the module refuses only its own card" with scenarios {
+  sim.allow_panics(1)
+  input = "4111111111111111\n5560001234567890\n4111111111111111\n"
+  settings = ["CARD_RANGES=testdata/ranges"]
+  scenarios.run(main_with_stray_range, autostart: false, settings: settings, () => {
+    expect run_command(general, input: input) == CommandResult {
+      exit_code: 1,
+      stdout: classic + "error=bad_answer\n" + classic,
+      stderr: "cardrange: line 2: the range module's answer was rejected\n",
     }
   })
 }

@@ -23,6 +23,19 @@ expect_exit 1 ranges
 } | diff - out
 echo 'cardrange: line 3: no range contains this card' | diff - err
 
+# A batch that can't be read, or whose answers are lost, doesn't pass for a finished one.
+code=0
+CARD_RANGES=ranges "$PROGRAM" --program general < ranges > out 2> err || code=$?
+[ "$code" = 2 ]
+diff /dev/null out
+echo "cardrange: \"standard input\": it's a folder" | diff - err
+
+if [ -w /dev/full ]; then
+  code=0
+  head -1 cards | CARD_RANGES=ranges "$PROGRAM" --program general > /dev/full 2> err || code=$?
+  [ "$code" = 101 ]
+fi
+
 # The ranges have to be in a folder.
 expect_exit 2 cards
 diff /dev/null out
