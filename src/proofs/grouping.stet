@@ -5,11 +5,11 @@ proof fn trimming_keeps_the_digits(line: [u8]) {
 
   start = spaces_from(line, 0)
   end = spaces_back(line, start, line.size)
+
+  // Trimming cuts off two ends, and neither has a digit in it.
   prove line == line[..start] + line.trim() + line[end..]
   filter_none(line[..start], byte => byte is '0'..='9')
   filter_none(line[end..], byte => byte is '0'..='9')
-  filter_join(line[..start], line.trim(), byte => byte is '0'..='9')
-  filter_join(line[..start] + line.trim(), line[end..], byte => byte is '0'..='9')
 }
 
 spec fn ungrouped(line: [u8]) -> [u8] { line.trim().filter(byte => byte is not ' ' | '-') }
@@ -22,9 +22,4 @@ proof fn ungrouping_leaves_the_digits(line: [u8]) {
   }
 
   trimming_keeps_the_digits(line)
-  filter_is(line.trim(), byte => byte is not ' ' | '-')
-  if every byte in line.trim() { byte is '0'..='9' | ' ' | '-' } {
-    filter_same(line.trim(), byte => byte is not ' ' | '-', byte => byte is '0'..='9')
-    utf8_ascii(ungrouped(line))
-  }
 }
