@@ -13,6 +13,11 @@
   longer prefix could be a whole number. Files that pad their ranges to 19 digits need them cut first.
 - **May a message show the digits in a file's name?** It doesn't, since a stray file may be named after
   a card. Each digit is shown as `#`, so `visa-1.csv` and `visa-2.csv` look alike in a message.
+- **May a product's name hold digits?** It may, and is printed as the file has it. So a card number that
+  was typed into the product column of an otherwise valid row would be printed.
+- **Should a run go on after Python has died?** It stops with 101, since files that were loaded again
+  might have changed in the middle of the batch. The answers so far are in order, but the remaining
+  lines get none, so a script has to check the exit code.
 
 ## Rules that must always hold
 1. A customer's card number never appears in the output or the logs, and nor does any digit of it

@@ -33,7 +33,9 @@ these lines, with an explanation on standard error, and the run goes on.
 | `error=bad_answer` | The Python module failed, or returned a range that doesn't contain the card. |
 
 It exits with 0 if every card was found, 1 if any was refused, and 2 if the options, the range files or
-the input can't be used. It stops with 101 if output is lost, or at the next card if Python has died.
+the input can't be used. It stops with 101 if output is lost, or if the module crashes as it loads the
+files. If Python dies later, a card that it was looking up gets `error=bad_answer`, and the run stops
+with 101 at the next card.
 
 ## Range files
 Every `.csv` file in the folder `CARD_RANGES` is loaded, apart from hidden ones, and one bad row stops
@@ -45,22 +47,42 @@ length. A range includes both. The files in testdata/ are made up.
     448400,448699,Visa Purchasing,US,yes
 
 ## How sure it is
+The proofs run from a line of input to the line that's printed for it. They stop at Python: they take
+the module's word for which ranges match, and for how long its longest range is. They say nothing of a
+run that stops with 101, apart from what it had printed or passed on by then.
+
 **Proved**
-- Among the ranges that the module returns, the product is that of the longest prefix. A card is a tie
-  exactly when different products share that length.
-- A commercial card on a consumer-only program gets the program's fallback class, and no card gets the
-  commercial class there. No other card is downgraded.
-- A lookup tells the module only a number's first digits: as many as the module says its longest range
-  has, and never all of them.
+- A line gets `error=bad_number` exactly when it isn't 12 to 19 digits, apart from spaces and hyphens,
+  and white space at its ends.
+- The module is asked at most once for a line, and is told only its first digits: as many as the module
+  says its longest range has, and never all of them. No other code takes more from the sealed number.
+- When the module's answer is accepted, the line that's printed is `error=no_range` exactly when it has
+  no range, and `error=tie` exactly when different products share its longest prefix. Otherwise it has
+  the product, the country and the commercial flag of the longest range.
+- The printed fee class is the one in the table above, for the program that was read from the command
+  line. On `consumer-only`, no line ends with the commercial class.
+- A card gets `error=bad_answer` exactly when the call of the module was stopped. That it's stopped
+  only when the module is at fault is only tested.
+- Each line that's read gets one line of output before the next is answered. Beyond whether it's a card
+  number, nothing of it reaches the output except through the module's answer. What the program itself
+  logs about it is a line number and fixed words.
+- Apart from `--help`, the exit code is 0 only if all the input was read and every card was found. It's
+  1 only if a card was refused.
+- The comparison that checks the module's ranges agrees with comparing them as numbers, at every length.
 
 **Enforced by the compiler.** Once a line has been read as a card number, it's sealed. Code outside
-src/card.stet can get at most its first 11 digits, and only the lookup may ask for those.
+src/card.stet can get at most its first 11 digits from the seal, and only the lookup may ask for those.
+Only src/main.stet can read standard input, and nothing is printed but the answers and the help.
 
-**Checked on every lookup.** Each range that the module returns contains the prefix, and doesn't start
-after its end. Otherwise the whole answer is rejected.
+**Checked on every lookup.** Each range that the module returns contains the prefix, doesn't start after
+its end, and has no tab or line feed in its product. Otherwise the whole answer is rejected.
 
 **Only tested**
 - The Python module: that it reads the files rightly, knows its longest range, and leaves out no match.
-- The comparison that says whether a range contains a prefix.
-- Reading numbers and printing answers, including that there's one answer for each line, and that no
-  message repeats a line of input or a card number given as an argument.
+  test/model.py compares the whole program with a plain model, on random files.
+- What's printed and logged when the module answers wrongly, raises an exception or dies. The runtime
+  adds a stack trace then, which may show the prefix. test/faulty_module.py checks that it doesn't depend
+  on any later digit.
+- That no message repeats a card number from an argument, or from a range file or its name. The masking
+  is proved to leave no digit from 0 to 9, but that each message uses it is only tested.
+- Reading the options, and splitting the input into lines.
