@@ -55,14 +55,14 @@ run that stops with 101, apart from what it had printed or passed on by then.
 - A line gets `error=bad_number` exactly when it isn't 12 to 19 digits, apart from spaces and hyphens,
   and white space at its ends.
 - The module is asked at most once for a line, and is told only its first digits: as many as the module
-  says its longest range has, and never all of them. No other code takes more from the sealed number.
+  says its longest range has, and never all of them. No other code asks for a longer prefix.
 - When the module's answer is accepted, the line that's printed is `error=no_range` exactly when it has
   no range, and `error=tie` exactly when different products share its longest prefix. Otherwise it has
   the product, the country and the commercial flag of the longest range.
 - The printed fee class is the one in the table above, for the program that was read from the command
   line. On `consumer-only`, no line ends with the commercial class.
-- A card gets `error=bad_answer` exactly when the call of the module was stopped. That it's stopped
-  only when the module is at fault is only tested.
+- A card gets `error=bad_answer` only if the one function that asks the module fails. That this happens
+  only when the module is at fault is tested, and not proved.
 - Each line that's read gets one line of output before the next is answered. Beyond whether it's a card
   number, nothing of it reaches the output except through the module's answer. What the program itself
   logs about it is a line number and fixed words.
