@@ -111,6 +111,16 @@ test "a card number in a bad file's name isn't repeated" with scenarios {
   })
 }
 
+test "a card number in a range's product column isn't printed" with scenarios {
+  with_ranges("testdata/card_as_product", () => {
+    expect run_command(general, input: "4123456789012345\n") == CommandResult {
+      exit_code: 2,
+      stderr: "cardrange: \"visa.csv\": line 3: "
+        + "the product has 12 or more digits, which could be a card number\n",
+    }
+  })
+}
+
 test "the folder of ranges has to be named" with scenarios {
   scenarios.run(main, autostart: false, () => {
     expect run_command(general) == CommandResult {
