@@ -74,6 +74,9 @@ pub fn print_answer(line: [u8], line_number: Int, catalog: Catalog, program: Pro
     if program == :consumer_only { not output.ends_with("\tfee_class=commercial") }
   }
 
+  // No line has enough digits to be a card number, wherever they came from.
+  claim before Console.print(output) { card.digits_in(output).size < 12 }
+
   // The log gets a line number and fixed words, so nothing from the line or from the module.
   claim never uses Log except [Log.line]
   claim before Log.line(message) {
