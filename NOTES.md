@@ -13,8 +13,9 @@
   longer prefix could be a whole number. Files that pad their ranges to 19 digits need them cut first.
 - **May a message show the digits in a file's name?** It doesn't, since a stray file may be named after
   a card. Each digit is shown as `#`, so `visa-1.csv` and `visa-2.csv` look alike in a message.
-- **May a product's name hold digits?** It may, and is printed as the file has it. So a card number that
-  was typed into the product column of an otherwise valid row would be printed.
+- **May a product's name hold digits?** Up to 11, since 12 could be a card number. So a row is refused
+  even for a harmless name like `Fleet 448400-448699`, while part of a number, as in `Card ending 2345`,
+  is printed. Allowing no digits would stop that too, and would refuse a name like `Visa 2020`.
 - **Should a run go on after Python has died?** It stops with 101, since files that were loaded again
   might have changed in the middle of the batch. The answers so far are in order, but the remaining
   lines get none, so a script has to check the exit code.

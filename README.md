@@ -40,7 +40,8 @@ with 101 at the next card.
 ## Range files
 Every `.csv` file in the folder `CARD_RANGES` is loaded, apart from hidden ones, and one bad row stops
 the run. `start` and `end` have the same number of digits, from 1 to 11, which is the range's prefix
-length. A range includes both. The files in testdata/ are made up.
+length. A range includes both. `product` has at most 11 digits, so that it can't be a card number.
+`country` is two capital letters, and `commercial` is `yes` or `no`. The files in testdata/ are made up.
 
     start,end,product,country,commercial
     4,4,Visa Classic,US,no
@@ -61,6 +62,7 @@ run that stops with 101, apart from what it had printed or passed on by then.
   the product, the country and the commercial flag of the longest range.
 - The printed fee class is the one in the table above, for the program that was read from the command
   line. On `consumer-only`, no line ends with the commercial class.
+- No answer has as many as 12 digits from 0 to 9, so none holds a whole card number.
 - A card gets `error=bad_answer` only if the one function that asks the module fails. That this happens
   only when the module is at fault is tested, and not proved.
 - Each line that's read gets one line of output before the next is answered. Beyond whether it's a card
@@ -75,7 +77,8 @@ src/card.stet can get at most its first 11 digits from the seal, and only the lo
 Only src/main.stet can read standard input, and nothing is printed but the answers and the help.
 
 **Checked on every lookup.** Each range that the module returns contains the prefix, doesn't start after
-its end, and has no tab or line feed in its product. Otherwise the whole answer is rejected.
+its end, and has no tab or line feed in its product, and at most 11 digits. Otherwise the whole answer is
+rejected.
 
 **Only tested**
 - The Python module: that it reads the files rightly, knows its longest range, and leaves out no match.

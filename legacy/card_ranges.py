@@ -15,6 +15,8 @@ HEADER = ["start", "end", "product", "country", "commercial"]
 
 # The shortest card number has 12 digits, so a longer prefix could be a whole one.
 PREFIX = re.compile("[0-9]{1,11}")
+# A product's name is printed, so it mustn't have 12 digits, in any script or grouping.
+TWELVE_DIGITS = re.compile(r"(?:\D*\d){12}")
 COUNTRY = re.compile("[A-Z]{2}")
 
 CardRange = namedtuple("CardRange", "start end product country is_commercial")
@@ -117,6 +119,8 @@ def _problem_with(row):
         return "start_after_end"
     if not (product and product.isprintable()):
         return "bad_product"
+    if TWELVE_DIGITS.match(product):
+        return "too_many_digits"
     if not COUNTRY.fullmatch(country):
         return "bad_country"
     if commercial not in ("yes", "no"):

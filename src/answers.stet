@@ -47,6 +47,8 @@ fn quote_line(quote: Quote) -> Text {
     }
   }
 
+  claim result.bytes.count(byte => byte is '0'..='9') < 12
+
   product = quote.product
   commercial = if product.is_commercial { "yes" } else { "no" }
   "product={product.name}\tcountry={product.country}\tcommercial={commercial}\tfee_class={quote.fee_class.label}"
@@ -75,7 +77,7 @@ pub fn print_answer(line: [u8], line_number: Int, catalog: Catalog, program: Pro
   }
 
   // No line has enough digits to be a card number, wherever they came from.
-  claim before Console.print(output) { card.digits_in(output).size < 12 }
+  claim before Console.print(output) { output.bytes.count(byte => byte is '0'..='9') < 12 }
 
   // The log gets a line number and fixed words, so nothing from the line or from the module.
   claim never uses Log except [Log.line]

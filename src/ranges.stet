@@ -4,8 +4,13 @@ part proofs/digits
 import grants
 import ./card { Prefix, PrefixLength }
 
-// A tab or a line break in a name could forge a field or a line of the output.
-pub type ProductName = Text where not it.is_empty() and it.bytes.all(byte => byte >= ' ')
+// A tab or a line break in a name could forge a field or a line of the output, and 12 digits could
+// be a card number, however they're grouped.
+pub type ProductName = Text
+  where not it.is_empty()
+    and it.bytes.all(byte => byte >= ' ')
+    and it.bytes.count(byte => byte is '0'..='9') < 12
+
 pub type Country = Text where it.size == 2 and it.bytes.all(byte => byte is 'A'..='Z')
 
 pub data Product { name: ProductName, country: Country, is_commercial: Bool }
@@ -49,6 +54,7 @@ pub table Problem | message: LogLine {
   bad_prefix      | "the start and the end need the same number of digits, from 1 to 11"
   start_after_end | "the start is after the end"
   bad_product     | "the product is blank, or has a character that can't be printed"
+  too_many_digits | "the product has 12 or more digits, which could be a card number"
   bad_country     | "the country has to be two capital letters"
   bad_commercial  | "commercial has to be yes or no"
 }

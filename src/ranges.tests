@@ -33,6 +33,11 @@ test "a range that's backwards, uneven or longer than the prefix doesn't contain
   expect not range.contains("450")
 }
 
+test "a product's name has fewer digits than any card number" {
+  (piece, count) = (each("0", "9 ", "4-x"), each(0..=20))
+  expect (ProductName.of("Visa " + piece.repeat(count)) is not none) == (count < 12)
+}
+
 test "the module answers from every file in the folder" {
   ranges = RangeTable.load(grants.readable("testdata/ranges"))
   expect ranges.longest_prefix() == 8

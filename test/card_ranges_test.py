@@ -1,5 +1,6 @@
 #!/usr/bin/env python3
 """Tests the Python module by itself."""
+import itertools
 import random
 import sys
 import tempfile
@@ -66,6 +67,15 @@ class LoadingTest(unittest.TestCase):
             (b"4,4,Visa,US,Y", "bad_commercial"),
         ]:
             self.assert_refused(HEADER + b"5,5,Mastercard,US,no\n" + row + b"\n", 3, problem)
+
+    def test_a_product_has_fewer_digits_than_any_card_number(self):
+        for digit, between, count in itertools.product("09４٤", ["", " ", "-", " x "], range(21)):
+            name = f"Visa {between.join(digit * count)} Gold"
+            contents = HEADER + f"4,4,{name},US,no\n".encode()
+            if count < 12:
+                self.assertEqual(load({"a.csv": contents}).matching("4")[0].product, name)
+            else:
+                self.assert_refused(contents, 2, "too_many_digits")
 
     def test_refuses_a_bad_file(self):
         self.assert_refused(b"", 1, "bad_header")

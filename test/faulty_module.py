@@ -97,6 +97,7 @@ class FaultyModuleTest(unittest.TestCase):
             'CardRange("", "", "Empty", "US", False)',
             'CardRange("5", "5", "Two\\nlines", "US", False)',
             'CardRange("5", "5", "Two\\tfields", "US", False)',
+            'CardRange("5", "5", "5123 4567 8901", "US", False)',
             'CardRange("5", "5", "Bad country", "U\\t", False)',
             'CardRange("5", "5", "Not a Bool", "US", "no")',
         ]:
