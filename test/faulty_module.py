@@ -96,6 +96,8 @@ class FaultyModuleTest(unittest.TestCase):
             'CardRange("5/", "5:", "Not digits", "US", False)',
             'CardRange("", "", "Empty", "US", False)',
             'CardRange("5", "5", "Two\\nlines", "US", False)',
+            'CardRange("5", "5", "Two\\u2028lines", "US", False)',
+            'CardRange("5", "5", "Three\\x85error=tie\\x85lines", "US", False)',
             'CardRange("5", "5", "Two\\tfields", "US", False)',
             'CardRange("5", "5", "5123 4567 8901", "US", False)',
             'CardRange("5", "5", "Bad country", "U\\t", False)',
