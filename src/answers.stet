@@ -40,6 +40,10 @@ spec fn is_output_for(output: [u8], matches: [Range], program: Program) -> Bool 
   }
 }
 
+spec fn is_plain_text(line: Str) -> Bool {
+  every char in line.chars { char == '\t' or not char.is_unsafe_to_print() }
+}
+
 fn quote_line(quote: Quote) -> Text {
   claim every program: Program {
     if quote.fee_class == fees.fee_class(quote.product, program) {
@@ -75,6 +79,9 @@ pub fn print_answer(line: [u8], line_number: Int, catalog: Catalog, program: Pro
   claim before Console.print(output) {
     if program == :consumer_only { not output.ends_with("\tfee_class=commercial") }
   }
+
+  // Nor does a line hold anything else that a script might split it at, or a terminal might obey.
+  claim before Console.print(output) { is_plain_text(output) }
 
   // No line has enough digits to be a card number, wherever they came from.
   claim before Console.print(output) { output.bytes.count(byte => byte is '0'..='9') < 12 }
