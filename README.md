@@ -62,7 +62,8 @@ run that stops with 101, apart from what it had printed or passed on by then.
   the product, the country and the commercial flag of the longest range.
 - The printed fee class is the one in the table above, for the program that was read from the command
   line. On `consumer-only`, no line ends with the commercial class.
-- No answer has as many as 12 digits from 0 to 9, so none holds a whole card number.
+- No answer has as many as 12 digits from 0 to 9, so none holds a whole card number. Nor has it a line
+  break of any kind, or a control character other than a tab.
 - A card gets `error=bad_answer` only if the one function that asks the module fails. That this happens
   only when the module is at fault is tested, and not proved.
 - Each line that's read gets one line of output before the next is answered. Beyond whether it's a card
@@ -77,8 +78,8 @@ src/card.stet can get at most its first 11 digits from the seal, and only the lo
 Only src/main.stet can read standard input, and nothing is printed but the answers and the help.
 
 **Checked on every lookup.** Each range that the module returns contains the prefix, doesn't start after
-its end, and has no tab or line feed in its product, and at most 11 digits. Otherwise the whole answer is
-rejected.
+its end, and has no control character or line break in its product, and at most 11 digits. Otherwise the
+whole answer is rejected.
 
 **Only tested**
 - The Python module: that it reads the files rightly, knows its longest range, and leaves out no match.

@@ -53,6 +53,8 @@ fn quote_line(quote: Quote) -> Text {
 
   claim result.bytes.count(byte => byte is '0'..='9') < 12
 
+  claim is_plain_text(result)
+
   product = quote.product
   commercial = if product.is_commercial { "yes" } else { "no" }
   "product={product.name}\tcountry={product.country}\tcommercial={commercial}\tfee_class={quote.fee_class.label}"

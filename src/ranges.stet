@@ -8,7 +8,9 @@ import ./card { Prefix, PrefixLength }
 // be a card number, however they're grouped.
 pub type ProductName = Text
   where not it.is_empty()
+    // The next line implies this, but proofs about bytes need it.
     and it.bytes.all(byte => byte >= ' ')
+    and not it.chars.any(char => char.is_unsafe_to_print())
     and it.bytes.count(byte => byte is '0'..='9') < 12
 
 pub type Country = Text where it.size == 2 and it.bytes.all(byte => byte is 'A'..='Z')
