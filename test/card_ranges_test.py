@@ -48,6 +48,12 @@ class LoadingTest(unittest.TestCase):
             [CardRange("04", "05", "Crédit, Or", "FR", False)],
         )
 
+    def test_reads_a_quoted_field_after_a_space(self):
+        for name in ["Visa", "Visa, Gold"]:
+            with self.subTest(name):
+                table = load({"a.csv": HEADER + f'4, 4, "{name}", US, no\n'.encode()})
+                self.assertEqual(table.matching("4"), [CardRange("4", "4", name, "US", False)])
+
     def test_refuses_a_bad_row(self):
         for row, problem in [
             (b"4,4,Visa,US", "bad_row"),
