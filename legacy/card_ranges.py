@@ -83,7 +83,7 @@ def load(folder):
 def _read_file(folder, name):
     try:
         with open(os.path.join(folder, name), encoding="utf-8-sig", newline="") as file:
-            return _read_rows(name, csv.reader(file, strict=True))
+            return _read_rows(name, csv.reader(file, strict=True, skipinitialspace=True))
     except OSError:
         raise FileError(name, None, "unreadable") from None
     except UnicodeDecodeError:
