@@ -83,6 +83,9 @@ class LoadingTest(unittest.TestCase):
             else:
                 self.assert_refused(contents, 2, "too_many_digits")
 
+    def test_an_unclosed_quote_is_reported_where_it_opens(self):
+        self.assert_refused(HEADER + b'4,4,"Visa,US,no\n' + b"5,5,Mastercard,US,no\n" * 10_000, 2, "bad_row")
+
     def test_refuses_a_bad_file(self):
         self.assert_refused(b"", 1, "bad_header")
         self.assert_refused(b"4,4,Visa,US,no\n", 1, "bad_header")
