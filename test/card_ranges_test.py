@@ -86,6 +86,21 @@ class LoadingTest(unittest.TestCase):
     def test_an_unclosed_quote_is_reported_where_it_opens(self):
         self.assert_refused(HEADER + b'4,4,"Visa,US,no\n' + b"5,5,Mastercard,US,no\n" * 10_000, 2, "bad_row")
 
+    def test_names_the_line_where_the_first_bad_row_begins(self):
+        sound = ["4,4,Visa,US,no\n", '5,5,"Gold, Plus",US,no\r\n', '6,6,"Ends a line\n",US,no\n', "\n", ",,,,\r"]
+        bad = [
+            ('4,4,"Visa,US,no\n', "bad_row"),
+            ('4,4,"Vi\nsa"x,US,no\n', "bad_row"),
+            ('4,4,"Visa\n",US\n', "bad_row"),
+            ('4,4,"Vi\r\n\r\nsa",US,no\n', "bad_product"),
+            ("42,41,Visa,US,no\n", "start_after_end"),
+        ]
+        rng = random.Random(1)
+        for _ in range(300):
+            before, after = ("".join(rng.choices(sound, k=rng.randrange(6))) for _ in range(2))
+            row, problem = rng.choice(bad)
+            self.assert_refused(HEADER + (before + row + after).encode(), len(before.splitlines()) + 2, problem)
+
     def test_refuses_a_bad_file(self):
         self.assert_refused(b"", 1, "bad_header")
         self.assert_refused(b"4,4,Visa,US,no\n", 1, "bad_header")
