@@ -93,18 +93,22 @@ def _read_file(folder, name):
 def _read_rows(name, reader):
     rows = ([cell.strip() for cell in row] for row in reader)
     ranges = []
+    line = 1  # Where the row begins. After an unclosed quote, the reader may be far beyond that.
     try:
         if next(rows, None) != HEADER:
-            raise FileError(name, 1, "bad_header")
+            raise FileError(name, line, "bad_header")
 
-        for row in filter(any, rows):
-            problem = _problem_with(row)
-            if problem:
-                raise FileError(name, reader.line_num, problem)
-            start, end, product, country, commercial = row
-            ranges.append(CardRange(start, end, product, country, commercial == "yes"))
+        line = reader.line_num + 1
+        for row in rows:
+            if any(row):
+                problem = _problem_with(row)
+                if problem:
+                    raise FileError(name, line, problem)
+                start, end, product, country, commercial = row
+                ranges.append(CardRange(start, end, product, country, commercial == "yes"))
+            line = reader.line_num + 1
     except csv.Error:
-        raise FileError(name, reader.line_num, "bad_row") from None
+        raise FileError(name, line, "bad_row") from None
     return ranges
 
 
