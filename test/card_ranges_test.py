@@ -124,6 +124,20 @@ class MatchingTest(unittest.TestCase):
     def test_leaves_out_ranges_longer_than_the_prefix(self):
         self.assertEqual(RangeTable([CardRange("300", "599", "Wide", "US", False)]).matching("4"), [])
 
+    def test_returns_each_range_once_however_the_files_repeat_it(self):
+        rows = list(itertools.product(["4,4", "40,41", "41,41"], ["Visa", "Gold"], ["US", "CA"], ["yes", "no"]))
+        rng = random.Random(1)
+        for _ in range(100):
+            files = {f"{part}.csv": rng.choices(rows, k=rng.randint(1, 12)) for part in range(3)}
+            table = load({
+                name: HEADER + "\n".join(map(",".join, drawn)).encode() for name, drawn in files.items()
+            })
+            self.assertCountEqual(table.matching("41"), {
+                CardRange(*ends.split(","), product, country, commercial == "yes")
+                for drawn in files.values()
+                for ends, product, country, commercial in drawn
+            })
+
     def test_agrees_with_a_search_by_number(self):
         rng = random.Random(1)
         for _ in range(30):
