@@ -50,7 +50,7 @@ class RangeTable:
     def __init__(self, ranges):
         self.longest_prefix = max(len(each.start) for each in ranges)
         self._buckets = defaultdict(list)
-        for each in ranges:
+        for each in dict.fromkeys(ranges):  # A repeat would only slow down every lookup of its cards.
             self._buckets[os.path.commonprefix([each.start, each.end])].append(each)
 
     def matching(self, prefix):
