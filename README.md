@@ -69,13 +69,14 @@ run that stops with 101, apart from what it had printed or passed on by then.
 - Each line that's read gets one line of output before the next is answered. Beyond whether it's a card
   number, nothing of it reaches the output except through the module's answer. What the program itself
   logs about it is a line number and fixed words.
-- Apart from `--help`, the exit code is 0 only if all the input was read and every card was found. It's
-  1 only if a card was refused.
+- Apart from `--help`, the exit code is 0 only if all the input was read and every card was found. Once
+  all the input has been read, it's 1 if a card was refused, and otherwise 0.
 - The comparison that checks the module's ranges agrees with comparing them as numbers, at every length.
 
 **Enforced by the compiler.** Once a line has been read as a card number, it's sealed. Code outside
 src/card.stet can get at most its first 11 digits from the seal, and only the lookup may ask for those.
-Only src/main.stet can read standard input, and nothing is printed but the answers and the help.
+Only the loop that answers each line can read standard input, and nothing is printed but the answers and
+the help.
 
 **Checked on every lookup.** Each range that the module returns contains the prefix, doesn't start after
 its end, and has no control character or line break in its product, and at most 11 digits. Otherwise the

@@ -18,6 +18,10 @@ import ./redact
 claim never uses Stdout except [print_answer, cli.read]
 claim never uses print_answer except [answer_each_line]
 
+// No other code can take a card from the input, to lose it or to log it.
+claim never uses Stdin except [answer_each_line]
+claim before answer_each_line(_, _) { answer_each_line never called }
+
 // Every card is answered for the program that the command line names.
 claim before print_answer(_, _, _, program) {
   any cli.read<Options> returned options { options.program == program }
@@ -44,11 +48,19 @@ Options is cli.Cli { program as "--program" }
 // Returns whether every card was found.
 fn answer_each_line(catalog: Catalog, program: Program) -> Bool {
   claim never uses Log except [print_answer]
+  claim never uses Stdin except [io.each_stdin_line]
+  claim io.each_stdin_line.calls.size == 1
+  claim succeeds == (io.each_stdin_line returned _)
+  claim if succeeds { result == print_answer never returned false }
 
   var line_number = 0, all_found = true
   io.each_stdin_line(line => {
     claim print_answer.calls.size == 1
     claim before print_answer(answered) { answered == line }
+
+    // The number that's logged is a count of the lines, so it says nothing of the card.
+    claim line_number == old line_number + 1
+    claim before print_answer(_, number) { number == old line_number + 1 }
 
     line_number += 1
     if not print_answer(line, line_number, catalog, program) { all_found = false }
@@ -81,6 +93,9 @@ fn main() -> u8 {
   }
 
   claim if result == 1 { print_answer returned false }
+  claim every answer_each_line returned all_found {
+    result == if all_found { 0 } else { 1 }
+  }
 
   options = cli.read<Options>("cardrange") catch e { return report_bad_usage(e) }
 
