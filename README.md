@@ -15,7 +15,7 @@ Building needs Python 3.11 or later and a C compiler. Ship the whole of out/.
 It reads numbers of 12 to 19 digits from standard input, one on each line, and ignores spaces and
 hyphens. It doesn't take them as arguments, which other users can see and shells keep in their history.
 The ranges are loaded once, so give a batch to one run. Half a million ranges take about 5 seconds and
-300 MB, and 100,000 cards then take about 2 seconds.
+300 MB, and 100,000 cards then take about 2 seconds. A card takes longer the more different ranges it's in.
 
 | `--program` | A consumer card's fee class | A commercial card's |
 |-|-|-|
