@@ -79,8 +79,8 @@ Only the loop that answers each line can read standard input, and nothing is pri
 the help.
 
 **Checked on every lookup.** Each range that the module returns contains the prefix, doesn't start after
-its end, and has no control character or line break in its product, and at most 11 digits. Otherwise the
-whole answer is rejected.
+its end, and names a product with at most 11 digits and no control character or line break. Otherwise
+the whole answer is rejected.
 
 **Only tested**
 - The Python module: that it reads the files rightly, knows its longest range, and leaves out no match.

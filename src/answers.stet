@@ -52,7 +52,6 @@ fn quote_line(quote: Quote) -> Text {
   }
 
   claim result.bytes.count(byte => byte is '0'..='9') < 12
-
   claim is_plain_text(result)
 
   product = quote.product
